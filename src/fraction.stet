@@ -1,0 +1,105 @@
+// Exact arithmetic. Floats would make 0.1 / 0.3 differ from 0.3 / 0.9, so rounding would settle
+// ties that belong to cost and name.
+import big { Integer }
+
+// Keeps a short text such as 1e999999999 from filling the memory. No float comes near it.
+const max_exponent = big.max_decimal_digits
+
+// It isn't kept in lowest terms, so compare values with `compare`, and not with `==`.
+pub type Fraction { pub readonly numerator: Integer, pub readonly denominator: Integer }
+  claim @denominator.value() > 0
+
+pub spec fn Fraction.top(self) -> Int { @numerator.value() }
+pub spec fn Fraction.bottom(self) -> Int { @denominator.value() }
+
+pub spec fn Fraction.is_below(self, other: Fraction) -> Bool {
+  @top() * other.bottom() < other.top() * @bottom()
+}
+
+pub spec fn Fraction.equals(self, other: Fraction) -> Bool {
+  @top() * other.bottom() == other.top() * @bottom()
+}
+
+pub fn Fraction.whole(number: Int) -> Fraction {
+  claim result.top() == number and result.bottom() == 1
+
+  Fraction { numerator: Integer.from_int(number), denominator: Integer.from_int(1) }
+}
+
+// Returns none unless the denominator is above zero.
+fn Fraction.of(take numerator: Integer, take denominator: Integer) -> Fraction? {
+  if denominator.sign() > 0 { Fraction { numerator, denominator } } else { none }
+}
+
+fn power_of_ten(exponent: Size) -> Integer { Integer.from_int(10).pow(exponent) }
+
+// Reads a decimal number, such as 12, -0.5 or 1.5E-06.
+pub fn Fraction.read(text: Str) -> Fraction? {
+  lowered = text.lower_ascii()
+  (mantissa, exponent_text) = lowered.cut('e')
+  exponent = if exponent_text is some(written) { try written.to_int() } else { 0 }
+  if not (-max_exponent <= exponent <= max_exponent) { return none }
+
+  is_negative = mantissa.starts_with("-")
+  unsigned = mantissa.strip_prefix("-") else mantissa.trim_prefix("+")
+  (whole_digits, after_point) = unsigned.cut('.')
+  decimals = after_point else ""
+  digits = whole_digits + decimals
+  if not digits.bytes.all(byte => byte.is_digit()) { return none }
+
+  magnitude = try big.Nat.parse_decimal(digits)
+  number = Integer.from_sign_and_magnitude(is_negative, magnitude)
+  shift = exponent - decimals.size
+  Fraction.of(number.mul(power_of_ten(max(shift, 0))), power_of_ten(max(-shift, 0)))
+}
+
+// Returns -1, 0 or 1, as this is less than, equal to or greater than `other`.
+pub fn Fraction.compare(self, other: Fraction) -> Int {
+  claim result == if @is_below(other) { -1 } else if @equals(other) { 0 } else { 1 }
+
+  @numerator.mul(other.denominator).compare(other.numerator.mul(@denominator))
+}
+
+pub fn Fraction.is_negative(self) -> Bool { @numerator.sign() < 0 }
+pub fn Fraction.is_positive(self) -> Bool { @numerator.sign() > 0 }
+
+// The sum is over the least common denominator, so a long total doesn't grow with every term.
+pub fn Fraction.plus(self, other: Fraction) -> Fraction {
+  common = @denominator.magnitude.gcd(other.denominator.magnitude).to_integer()
+  own_scale = quotient(other.denominator, common)
+  other_scale = quotient(@denominator, common)
+  numerator = @numerator.mul(own_scale).add(other.numerator.mul(other_scale))
+  Fraction.of(numerator, @denominator.mul(own_scale)) else panic("both scales are above zero")
+}
+
+pub fn Fraction.times(self, other: Fraction) -> Fraction {
+  Fraction {
+    numerator: @numerator.mul(other.numerator),
+    denominator: @denominator.mul(other.denominator),
+  }
+}
+
+pub fn Fraction.divided_by(self, divisor: Fraction) -> Fraction {
+  proved require divisor.top() > 0
+  claim result.top() == @top() * divisor.bottom()
+  claim result.bottom() == @bottom() * divisor.top()
+
+  Fraction {
+    numerator: @numerator.mul(divisor.denominator),
+    denominator: @denominator.mul(divisor.numerator),
+  }
+}
+
+// Rounds to the nearest number with this many decimal places.
+pub fn Fraction.to_fixed(self, places: Size) -> Text {
+  require places > 0
+
+  scaled = quotient(@numerator.mul(power_of_ten(places)), @denominator)
+  digits = scaled.abs().decimal().pad_start(places + 1, '0')
+  point = digits.size - places
+  "{if scaled.negative { "-" } else { "" }}{digits[..point]}.{digits[point..]}"
+}
+
+fn quotient(dividend: Integer, divisor: Integer) -> Integer {
+  dividend.div_rounded(divisor, :half_up) else panic("the divisor isn't zero")
+}
