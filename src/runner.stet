@@ -1,0 +1,166 @@
+// Runs one simulator for each recipe, from a single loop that owns all the processes.
+import children { Children }
+import exec
+import logging
+import streams { LineReader }
+import system
+import tasks
+import ./outcome
+import ./plan { Candidate }
+import ./ranking { Trial }
+import ./schedule { Limit, Schedule }
+import ./transcript { Transcript }
+
+// One simulator that never ends its line mustn't use up the memory that every trial depends on.
+const max_line_bytes = 1 << 20
+
+// How long a simulator's own helper processes get to exit after it has.
+const helper_grace = 1s
+
+type RunningTrial {
+  candidate: Candidate,
+  transcript: Transcript = Transcript.new(),
+  output: LineReader = LineReader.new(max_line_bytes),
+  errors: LineReader = LineReader.new(max_line_bytes),
+}
+
+type Runner {
+  schedule: Schedule,
+  processes: Children<Size> = Children.new(max_queued_bytes: system.no_limit),
+  running: Map<Size, RunningTrial> = Map(),
+  ended: Map<Size, Trial> = Map(),
+}
+
+// Returns a trial for each candidate, in the same order. `deadline` counts from a trial's own
+// start.
+pub fn run(
+  simulator: Command,
+  candidates: [Candidate],
+  limit: Limit,
+  deadline: Duration,
+) -> List<Trial> {
+  var runner = Runner { schedule: Schedule.new(limit, candidates.size) }
+  loop {
+    if runner.schedule.start_next() is some(index) {
+      runner.start(index, candidates[index], simulator, deadline)
+
+      // Recipes are written and deadlines are enforced only in a wait. Without this one, the first
+      // trials of a large batch would spend their time waiting for the rest to start.
+      tasks.limit_waits(0s, () => runner.processes.wait())
+    } else if runner.processes.is_empty() {
+      break
+    } else {
+      runner.processes.wait()
+    }
+
+    runner.handle_events()
+  }
+
+  List.filled_by(
+    candidates.size,
+    index => runner.ended.get(index) else panic("every trial has ended"),
+  )
+}
+
+fn Runner.start(
+  edit self,
+  index: Size,
+  candidate: Candidate,
+  simulator: Command,
+  deadline: Duration,
+) {
+  options = exec.Start {
+    input: :pipe,
+    output: :pipe,
+    error: :pipe,
+    // The simulator may be a script, and a kill has to reach all of it.
+    group: :tree(helper_grace),
+    input_permit: exec.any_input(),
+  }
+
+  logging.info("starting trial", [("recipe", "{candidate.name}"), ("deadline", "{deadline}")])
+  is_new = @processes.add(index, exec.start(simulator, options), timeout: deadline)
+  if not is_new { panic("each trial starts once") }
+  @running[index] = RunningTrial { candidate }
+
+  match @processes.send(index, candidate.input) {
+    :queued => @processes.close(index)
+    :closed => {}  // It didn't start, and its exit event will say why.
+    :full => panic("the queue has no limit")
+  }
+}
+
+fn Runner.handle_events(edit self) {
+  while @processes.next() is some(event) {
+    match take event {
+      :output(index, bytes) => {
+        edit trial = @running.get(index) else panic("only a running trial has events")
+        trial.read_output(bytes, is_last: false)
+      }
+      :error(index, bytes) => {
+        edit trial = @running.get(index) else panic("only a running trial has events")
+        trial.read_errors(bytes, is_last: false)
+      }
+      :writable(_) => {}
+      :exited(index, ending) => {
+        trial = @running.swap_remove(index) else panic("only a running trial has events")
+        @ended[index] = trial.finish(ending)
+        @schedule.release(index)
+      }
+    }
+  }
+}
+
+fn RunningTrial.read_output(edit self, take bytes: List<u8>, is_last: Bool) {
+  loop {
+    has_line = @output.next_from_buffer(edit bytes, is_last) catch _ {
+      @transcript.add_long_line()
+      continue
+    }
+
+    if not has_line { return }
+    line = @output.line().utf8_lossy()
+    logging.debug("simulator output", [("recipe", "{@candidate.name}"), ("line", "{line}")])
+    @transcript.add_line(line)
+  }
+}
+
+fn RunningTrial.read_errors(edit self, take bytes: List<u8>, is_last: Bool) {
+  loop {
+    has_line = @errors.next_from_buffer(edit bytes, is_last) catch too_long {
+      logging.warn("simulator error output skipped", [
+        ("recipe", "{@candidate.name}"),
+        ("why", "{too_long}"),
+      ])
+      continue
+    }
+
+    if not has_line { return }
+    line = @errors.line().utf8_lossy()
+    logging.warn("simulator error output", [("recipe", "{@candidate.name}"), ("line", "{line}")])
+  }
+}
+
+fn RunningTrial.finish(take self, ending: exec.RunResult) -> Trial {
+  @read_output([], is_last: true)
+  @read_errors([], is_last: true)
+
+  name = @candidate.name
+  if ending.status is :timed_out {
+    logging.warn("trial killed at deadline", [("recipe", "{name}")])
+  }
+
+  verdict = outcome.judge(ending, @transcript.reported)
+  match verdict {
+    :scored(_) => logging.info("trial scored", [("recipe", "{name}")])
+    :unfinished(reason) =>
+      logging.warn("trial unfinished", [("recipe", "{name}"), ("why", "{reason.explain()}")])
+  }
+
+  Trial {
+    name,
+    chemical_cost: @candidate.chemical_cost,
+    outcome: verdict,
+    last_progress: @transcript.last_progress,
+  }
+}

@@ -1,0 +1,179 @@
+import exec { FakeExec, FakeStreams, Script, ScriptStep, Scripts }
+import system { FakeLog }
+import ./fraction { Fraction }
+
+with Exec, Scripts = FakeExec.new(), Net = FakeStreams.new(), Log = FakeLog.new()
+
+const good_result = "result cleaned_flux=60 clean_membrane_flux=80\n"
+
+// A simulator that reads its recipe, and then takes these steps.
+fn simulator(take steps: List<ScriptStep>, code: Int = 0) -> Script {
+  steps.insert(0, :read_to_end)
+  Script { steps, code }
+}
+
+// Runs a recipe for each script. They're named r0, r1 and so on.
+fn run_scripts(scripts: [Script], limit: Limit = 2, deadline: Duration = 10s) -> List<Trial> {
+  for script in scripts { Exec.register_once("sim", script) }
+  candidates = List.filled_by(scripts.size, index => {
+    Candidate { name: "r{index}", chemical_cost: Fraction.whole(index), input: "recipe {index}\n" }
+  })
+
+  run("sim", candidates, limit, deadline)
+}
+
+fn verdicts(trials: [Trial]) -> List<Text> {
+  trials.map(trial => match trial.outcome {
+    :scored(score) => score.recovery.to_fixed(2)
+    :unfinished(reason) => reason.explain()
+  })
+}
+
+test "no recipes need no simulator" {
+  expect run_scripts([]).is_empty()
+  expect Exec.spawn never called
+}
+
+test "each simulator gets its own recipe, and each recipe its own result" {
+  trials = run_scripts([
+    simulator([
+      :stdout("soak 1\nresult cleaned_"),
+      :sleep(3s),
+      :stdout("flux=1 clean_membrane_flux=4\r\n"),
+    ]),
+    simulator([
+      :sleep(1s),
+      :stdout("soak 2\n"),
+      :stdout("result cleaned_flux=2 clean_membrane_flux=4"),
+    ]),
+    simulator([:stdout(good_result)]),
+  ])
+
+  expect verdicts(trials) == ["0.25", "0.50", "0.75"]
+  expect trials.map(trial => (trial.name, trial.last_progress))
+    == [("r0", "soak 1"), ("r1", "soak 2"), ("r2", none)]
+  expect List.filled_by(3, n => Exec.stdin_of(n)) == ["recipe 0\n", "recipe 1\n", "recipe 2\n"]
+}
+
+test "a stalled trial is killed at its deadline, even if it has printed a result" {
+  began = Clock.monotonic()
+  stalled = Script {
+    ..simulator([:stdout(each("", good_result)), :sleep(1h)]),
+    ignores_signals: true,
+  }
+
+  expect verdicts(run_scripts([stalled])) == ["killed at its deadline"]
+  expect 10s <= Clock.monotonic() - began < 10100ms
+}
+
+test "progress doesn't put off the deadline" {
+  busy = simulator([:sleep(6s), :stdout("half\n"), :sleep(6s), :stdout(good_result)])
+  expect verdicts(run_scripts([busy])) == ["killed at its deadline"]
+}
+
+test "time spent waiting for a turn doesn't count toward the deadline" {
+  slow = simulator([:sleep(9s), :stdout(good_result)])
+  expect verdicts(run_scripts([slow, slow, slow], limit: 1)) == ["0.75", "0.75", "0.75"]
+}
+
+test "a trial that goes wrong makes room for the next" {
+  trials = run_scripts(
+    scripts: [
+      Script { runnable: false },
+      simulator([:stdout(good_result)], code: 3),
+      simulator([:stderr(good_result)]),
+      simulator([:stdout("x".repeat(max_line_bytes) + "\n" + good_result)]),
+      simulator([:stderr("x".repeat(max_line_bytes) + "\n"), :stdout(good_result)]),
+    ],
+    limit: 1,
+  )
+
+  expect verdicts(trials) == [
+    "couldn't start: the simulator isn't a program",
+    "crashed with exit code 3",
+    "malformed result: it printed no result line",
+    "malformed result: it printed a line that's too long to read",
+    "0.75",
+  ]
+}
+
+test "the log has each start, deadline kill and outcome" {
+  _ = run_scripts([
+    simulator([:sleep(1h)]),
+    simulator([:sleep(1s), :stderr("low pH"), :stdout(good_result)]),
+  ])
+  expect Log.lines.filter(line => not line.starts_with("debug")) == [
+    `info: starting trial recipe="r0" deadline=10s`,
+    `info: starting trial recipe="r1" deadline=10s`,
+    `warn: simulator error output recipe="r1" line="low pH"`,
+    `info: trial scored recipe="r1"`,
+    `warn: trial killed at deadline recipe="r0"`,
+    `warn: trial unfinished recipe="r0" why="killed at its deadline"`,
+  ]
+}
+
+table Behavior | seconds: Int | verdict: Str {
+  quick        | 1            | "0.75"
+  slow         | 7            | "0.75"
+  crashes      | 2            | "crashed with exit code 1"
+  stalls       | 3600         | "killed at its deadline"
+}
+
+fn Behavior.script(self) -> Script {
+  simulator(
+    [:stdout(good_result), :sleep(@seconds * 1s)],
+    code: if self is :crashes { 1 } else { 0 },
+  )
+}
+
+type SmallLimit = Int where 1 <= it <= 4
+type Batch = List<Behavior> where it.size <= 10
+
+fn most_running_at_once() -> Int {
+  var running = 0, most = 0
+  for line in Log.lines {
+    if line.contains("starting trial") { running += 1 }
+    if line.contains("trial scored") or line.contains("trial unfinished") { running -= 1 }
+    most = max(most, running)
+  }
+
+  most
+}
+
+test "trials run side by side, up to the limit and never beyond it" (
+  batch: Batch,
+  limit: SmallLimit,
+) {
+  began = Clock.monotonic()
+  trials = run_scripts(batch.map(behavior => behavior.script()), limit)
+  elapsed = Clock.monotonic() - began
+
+  expect verdicts(trials) == batch.map(behavior => copy behavior.verdict)
+  expect Exec.spawn.calls.size == batch.size
+  expect most_running_at_once() == min(limit, batch.size)
+
+  // Each trial should take the place that's free first, and hold it for 10 seconds at most.
+  var free_at = List.filled(limit, 0)
+  for behavior in batch {
+    free_at.sort()
+    free_at[0] += min(behavior.seconds, 10)
+  }
+
+  expect elapsed / 1s == (free_at.max() else panic("the limit is at least 1"))
+}
+
+test "whatever fails, only a trial that finished is scored" {
+  batch: List<Behavior> = [:stalls, :quick, :crashes, :slow]
+  simulate(() => {
+    trials = run_scripts(batch.map(behavior => behavior.script()))
+    expect trials.map(trial => trial.name) == ["r0", "r1", "r2", "r3"]
+
+    // A start that fails leaves its script to the next, so find each script's recipe by its input.
+    finishers = List.filled_by(Exec.calls.size, n => n).filter(n => batch[n] is :quick | :slow)
+    for index, trial in trials {
+      if trial.outcome is :scored(_) {
+        expect finishers.any(n => Exec.stdin_of(n) == "recipe {index}\n")
+      }
+    }
+  })
+}
