@@ -2,7 +2,9 @@ import cli
 import exec
 import io
 import logging
+import sockets
 import system
+import tasks
 import ./plan { Candidate }
 import ./ranking
 import ./report
@@ -13,6 +15,9 @@ const all_scored: u8 = 0
 const some_unfinished: u8 = 1
 const nothing_run: u8 = 2
 const report_lost: u8 = 3
+
+// After Ctrl-C, how long there is to kill the trials and write the report.
+const shutdown_grace = 30s
 
 type Deadline = Duration where it > 0s, "has to be longer than zero"
 
@@ -39,7 +44,8 @@ fn run_and_report(simulator: Command, candidates: [Candidate], options: Options)
     trials = runner.run(simulator, candidates, options.jobs, options.deadline)
   }
 
-  io.write_stdout(report.text(trials)) catch e {
+  // An interrupted run still reports the trials that it finished.
+  tasks.uncanceled(forever, () => io.write_stdout(report.text(trials))) catch e {
     return io.report(report_lost, "recipe-trials: the report couldn't be written: {e}")
   }
 
@@ -61,5 +67,10 @@ fn main() -> u8 {
     return io.report(nothing_run, "recipe-trials: can't run {options.simulator.text()}: {e}")
   }
 
-  run_and_report(simulator, candidates, options)
+  (exit_code, received) = sockets.until_signal([:int, :term, :hup], shutdown_grace, () => {
+    run_and_report(simulator, candidates, options)
+  })
+
+  if received is some(signal) { Signals.exit_with_signal(signal) }
+  exit_code
 }

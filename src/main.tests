@@ -1,6 +1,6 @@
 // These tests run the real main on a simulated machine.
 import exec { Script }
-import server/scenarios { CommandResult, run_command, start_command, write_file }
+import server/scenarios { CommandResult, run_command, start_command, wait, write_file }
 
 with scenarios
 
@@ -130,5 +130,37 @@ test "a report that nobody receives is an error" {
     process = start_command(arguments)
     process.close_output()
     expect process.wait_for_exit(1m) == 3
+  })
+}
+
+test "an interrupted run kills its trials, and reports those that had finished" {
+  with_tool(() => {
+    write_plan([
+      recipe("done", 500),
+      recipe("running", 1),
+      recipe("printed", 1),
+      recipe("waiting", 1),
+    ])
+    next_simulator(result(60))
+    next_simulator("soak 40%", runs_for: 1h)
+    next_simulator(result(80), runs_for: 1h)
+    process = start_command(arguments)
+    wait(5s)
+    process.signal(each(:int, :term, :hup))
+    expect process.wait_for_exit(1s) is some(code) and code > 128
+    expect Exec.spawn.calls.size == 3
+    expect before Stdout.write_unbuffered(_, _) { Exec.signal(kind: :kill).calls.size >= 2 }
+    expect process.stdout() == """
+      Ranking
+      rank  recipe  recovery  chemical cost  cleaned flux  clean-membrane flux
+         1  done    0.750000         1.0000            60                   80
+
+      Unfinished
+      recipe   why                                  last progress
+      running  killed when the run was interrupted  soak 40%
+      printed  killed when the run was interrupted  -
+      waiting  the run ended before its turn        -
+
+      """
   })
 }

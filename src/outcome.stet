@@ -16,6 +16,7 @@ pub type Outcome = scored(Score) | unfinished(Reason)
 pub type Reason =
   | past_deadline
   | interrupted
+  | never_started
   | not_runnable
   | start_failed(system.FsError)
   | needs_terminal
@@ -78,6 +79,7 @@ pub fn Reason.explain(self) -> Text {
   match self {
     :past_deadline => "killed at its deadline"
     :interrupted => "killed when the run was interrupted"
+    :never_started => "the run ended before its turn"
     :not_runnable => "couldn't start: the simulator isn't a program"
     :start_failed(cause) => "couldn't start: {cause}"
     :needs_terminal => "killed when it tried to use the terminal"

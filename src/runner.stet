@@ -31,8 +31,8 @@ type Runner {
   ended: Map<Size, Trial> = Map(),
 }
 
-// Returns a trial for each candidate, in the same order. `deadline` counts from a trial's own
-// start.
+// Returns a trial for each candidate, in the same order, even if the task is canceled. `deadline`
+// counts from a trial's own start.
 pub fn run(
   simulator: Command,
   candidates: [Candidate],
@@ -40,7 +40,7 @@ pub fn run(
   deadline: Duration,
 ) -> List<Trial> {
   var runner = Runner { schedule: Schedule.new(limit, candidates.size) }
-  loop {
+  while not tasks.is_canceled() {
     if runner.schedule.start_next() is some(index) {
       runner.start(index, candidates[index], simulator, deadline)
 
@@ -56,10 +56,29 @@ pub fn run(
     runner.handle_events()
   }
 
-  List.filled_by(
-    candidates.size,
-    index => runner.ended.get(index) else panic("every trial has ended"),
-  )
+  runner.kill_running()
+  List.filled_by(candidates.size, index => {
+    if index >= runner.schedule.started { return never_started(candidates[index]) }
+    runner.ended.get(index) else panic("every trial that started has ended")
+  })
+}
+
+fn never_started(candidate: Candidate) -> Trial {
+  Trial {
+    name: candidate.name,
+    chemical_cost: candidate.chemical_cost,
+    outcome: :unfinished(:never_started),
+  }
+}
+
+fn Runner.kill_running(edit self) {
+  tasks.uncanceled(forever, () => {
+    for index in @running.keys() { @processes.stop(index) }
+    while not @processes.is_empty() {
+      @processes.wait()
+      @handle_events()
+    }
+  })
 }
 
 fn Runner.start(
