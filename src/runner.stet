@@ -17,6 +17,10 @@ const max_line_bytes = 1 << 20
 // How long a simulator's own helper processes get to exit after it has.
 const helper_grace = 1s
 
+// How long a killed simulator gets to disappear. It takes longer only if it's stuck in the system,
+// as on a dead disk.
+const kill_wait = 5s
+
 type RunningTrial {
   candidate: Candidate,
   transcript: Transcript = Transcript.new(),
@@ -98,7 +102,8 @@ fn Runner.start(
   }
 
   logging.info("starting trial", [("recipe", "{candidate.name}"), ("deadline", "{deadline}")])
-  is_new = @processes.add(index, exec.start(simulator, options), timeout: deadline)
+  stop = exec.StopOptions { grace: 0s, after_kill: kill_wait }
+  is_new = @processes.add(index, exec.start(simulator, options), deadline, stop)
   if not is_new { panic("each trial starts once") }
   @running[index] = RunningTrial { candidate }
 
@@ -123,8 +128,16 @@ fn Runner.handle_events(edit self) {
       :writable(_) => {}
       :exited(index, ending) => {
         trial = @running.swap_remove(index) else panic("only a running trial has events")
+        if ending.stop_result is some(:timed_out) {
+          // Starting another in its place could break the limit.
+          logging.error("simulator outlived its kill, and keeps its place", [
+            ("recipe", "{trial.candidate.name}"),
+          ])
+        } else {
+          @schedule.release(index)
+        }
+
         @ended[index] = trial.finish(ending)
-        @schedule.release(index)
       }
     }
   }

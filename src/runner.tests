@@ -97,6 +97,13 @@ test "a trial that goes wrong makes room for the next" {
   ]
 }
 
+test "a simulator that outlives its kill still counts toward the limit" {
+  Exec.signal.answer_next(:done)  // The fake never gets the kill.
+  trials = run_scripts([simulator([:sleep(1h)]), simulator([:stdout(good_result)])], limit: 1)
+  expect verdicts(trials) == ["killed at its deadline", "the run ended before its turn"]
+  expect Log.lines.has(`error: simulator outlived its kill, and keeps its place recipe="r0"`)
+}
+
 test "the log has each start, deadline kill and outcome" {
   _ = run_scripts([
     simulator([:sleep(1h)]),
