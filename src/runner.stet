@@ -92,6 +92,24 @@ fn Runner.start(
   simulator: Command,
   deadline: Duration,
 ) {
+  started = @start_process(simulator)
+  logging.info("starting trial", [("recipe", "{candidate.name}"), ("deadline", "{deadline}")])
+  stop = exec.StopOptions { grace: 0s, after_kill: kill_wait }
+  is_new = @processes.add(index, started, deadline, stop)
+  if not is_new { panic("each trial starts once") }
+  @running[index] = RunningTrial { candidate }
+
+  match @processes.send(index, candidate.input) {
+    :queued => @processes.close(index)
+    :closed => {}  // It didn't start, and its exit event will say why.
+    :full => panic("the queue has no limit")
+  }
+}
+
+// The system may run out of open files before the limit is reached. That's no fault of the
+// recipe's, so this tries again each time another trial ends. It doesn't after :busy, when the
+// simulator may have started.
+fn Runner.start_process(edit self, simulator: Command) -> exec.StartResult {
   options = exec.Start {
     input: :pipe,
     output: :pipe,
@@ -101,16 +119,17 @@ fn Runner.start(
     input_permit: exec.any_input(),
   }
 
-  logging.info("starting trial", [("recipe", "{candidate.name}"), ("deadline", "{deadline}")])
-  stop = exec.StopOptions { grace: 0s, after_kill: kill_wait }
-  is_new = @processes.add(index, exec.start(simulator, options), deadline, stop)
-  if not is_new { panic("each trial starts once") }
-  @running[index] = RunningTrial { candidate }
+  loop {
+    started = exec.start(simulator, options)
+    if started is not :failed(:too_many) or @running.is_empty() { return started }
 
-  match @processes.send(index, candidate.input) {
-    :queued => @processes.close(index)
-    :closed => {}  // It didn't start, and its exit event will say why.
-    :full => panic("the queue has no limit")
+    logging.warn("too many files are open, so the next trial waits for one to end")
+    were_running = @running.size
+    while @running.size == were_running {
+      if tasks.is_canceled() { return :failed(:canceled) }
+      @processes.wait()
+      @handle_events()
+    }
   }
 }
 

@@ -104,6 +104,11 @@ test "a simulator that outlives its kill still counts toward the limit" {
   expect Log.lines.has(`error: simulator outlived its kill, and keeps its place recipe="r0"`)
 }
 
+test "with no room for even one simulator, the trial is unfinished" {
+  Exec.spawn.answer_next(:failed(:too_many))
+  expect verdicts(run_scripts([simulator([])])) == ["couldn't start: too many files are open"]
+}
+
 test "the log has each start, deadline kill and outcome" {
   _ = run_scripts([
     simulator([:sleep(1h)]),
