@@ -20,11 +20,6 @@ pub spec fn Fraction.equals(self, other: Fraction) -> Bool {
   @top() * other.bottom() == other.top() * @bottom()
 }
 
-// Cross-multiplying puts fractions in a consistent order, which is what a sort needs.
-pub proof fn order_is_consistent(a: Fraction, b: Fraction, c: Fraction) {
-  claim if a.is_below(c) { a.is_below(b) or b.is_below(c) }
-}
-
 pub fn Fraction.whole(number: Int) -> Fraction {
   claim result.top() == number and result.bottom() == 1
 

@@ -40,18 +40,10 @@ fn comes_before(a: Scored, b: Scored) -> Bool {
   a.name < b.name
 }
 
+// The rule puts any three rows in a consistent order, which is what a sort needs.
 proof fn ranking_is_consistent(a: Scored, b: Scored, c: Scored) {
   claim if is_better(a, c) { is_better(a, b) or is_better(b, c) }
   claim not (is_better(b, c) and is_better(c, b))
-
-  fraction.order_is_consistent(c.score.recovery, b.score.recovery, a.score.recovery)
-  fraction.order_is_consistent(b.score.recovery, c.score.recovery, a.score.recovery)
-  fraction.order_is_consistent(c.score.recovery, a.score.recovery, b.score.recovery)
-  fraction.order_is_consistent(a.score.recovery, c.score.recovery, b.score.recovery)
-  fraction.order_is_consistent(b.score.recovery, a.score.recovery, c.score.recovery)
-  fraction.order_is_consistent(a.chemical_cost, b.chemical_cost, c.chemical_cost)
-  fraction.order_is_consistent(a.chemical_cost, c.chemical_cost, b.chemical_cost)
-  fraction.order_is_consistent(b.chemical_cost, a.chemical_cost, c.chemical_cost)
 }
 
 fn merge(left: [Scored], right: [Scored]) -> List<Scored> {
@@ -92,7 +84,7 @@ fn merge(left: [Scored], right: [Scored]) -> List<Scored> {
   rows
 }
 
-// The library's sort_with gives the same order, but can't be proved to with a comparison that
+// The library's sort_with would give the same order, but its proof fails for a comparison that
 // multiplies big integers.
 fn best_first(rows: [Scored]) -> List<Scored> {
   claim is_permutation(result, rows)
