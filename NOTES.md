@@ -12,3 +12,16 @@
 4. A higher recovery always ranks first. Equal recoveries go by lower chemical cost, then by recipe name.
 5. A stalled trial is killed at its deadline, before it's written down as unfinished, and doesn't hold up the others.
 6. Each of my recipes gets one trial, is sent to that trial alone, and is in the report exactly once.
+
+## Other rules that a user would notice
+- Ranking uses exact values. The report rounds recovery to 6 places and cost to 4, so two rows that look tied may not be.
+- Names are compared by Unicode code point, so "B" comes before "a", and "r10" before "r2".
+- Unfinished trials are listed in the plan's order.
+- A plan is refused whole for a blank or repeated name, a negative amount, a chemical with no price or an unknown field. A recipe with no steps is allowed, as a control.
+- A clean-membrane flux of zero or less is rejected, even if the cleaned flux is negative too.
+- A good result doesn't count if the simulator then hangs, crashes or prints another result.
+- Processes that a simulator leaves behind get one second to exit. After that they're killed and the trial is unfinished, since they may still have been writing its result.
+- A line of over 1 MiB on a simulator's output makes its result malformed. A number may have 5,000 digits and an exponent of ±5,000. These keep one broken simulator from using up the memory of the whole run.
+- If open files run out before the limit is reached, the next trial waits for one to end. Any other failure to start leaves the trial unfinished.
+- A simulator that survives its kill, as on a dead disk, keeps counting toward the limit. If no place is left, the remaining recipes are listed as unfinished.
+- While nothing reads a piped log, the run pauses, and deadline kills wait with it.
