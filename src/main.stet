@@ -5,6 +5,7 @@ import logging
 import sockets
 import system
 import tasks
+import ./log_writer { Backlog }
 import ./plan { Candidate }
 import ./ranking
 import ./report
@@ -39,9 +40,14 @@ Options is cli.Cli {
 }
 
 fn run_and_report(simulator: Command, candidates: [Candidate], options: Options) -> u8 {
+  logger = logging.JsonLogger.new(min_level: if options.verbose { :debug } else { :info })
   var trials = List<ranking.Trial>()
-  with Log = logging.JsonLogger.new(min_level: if options.verbose { :debug } else { :info }) {
-    trials = runner.run(simulator, candidates, options.jobs, options.deadline)
+  with Backlog = log_writer.Unsent.for_standard_error(),
+      Log = log_writer.ToBacklog {},
+      Log = logger {
+    trials = log_writer.send_during(() => {
+      runner.run(simulator, candidates, options.jobs, options.deadline)
+    })
   }
 
   // An interrupted run still reports the trials that it finished.
