@@ -25,3 +25,4 @@
 - If open files run out before the limit is reached, the next trial waits for one to end. Any other failure to start leaves the trial unfinished.
 - A simulator that survives its kill, as on a dead disk, keeps counting toward the limit. If no place is left, the remaining recipes are listed as unfinished.
 - While nothing reads the log, the trials carry on and the log is kept in memory. The report waits until the log has been read, so the two never mix. After Ctrl-C it waits 5 s at most.
+- While 16 MiB of the log is unread, a simulator's own lines are left out of it, and their number is logged when the trial ends. Starts, kills and outcomes are never left out.

@@ -5,12 +5,15 @@ import net
 import system
 import tasks
 
+// One simulator that floods an unread log mustn't use up the memory that every trial depends on.
+const max_unsent_bytes = 16 << 20
+
 // After Ctrl-C, how long the reader gets to take the rest of the log.
 const interrupted_wait = 5s
 
 const fell_behind = tasks.Notify.new()
 
-pub shared port Backlog = Unsent { add, send_some, blocked_stream }
+pub shared port Backlog = Unsent { add, has_room, send_some, blocked_stream }
 
 // What the reader hasn't taken yet is `bytes[sent..]`.
 pub type Unsent { stream: net.ConnId?, bytes: List<u8> = [], sent: Size = 0 }
@@ -21,6 +24,9 @@ pub fn Unsent.for_standard_error() -> Unsent {
 }
 
 fn Unsent.size(self) -> Size { @bytes.size - @sent }
+
+// Ask this before logging a simulator's own lines, of which there may be no end.
+fn Unsent.has_room(self) -> Bool { @size() < max_unsent_bytes }
 
 fn Unsent.blocked_stream(self) -> net.ConnId? {
   if @size() > 0 { @stream } else { none }

@@ -5,6 +5,7 @@ import logging
 import streams { LineReader }
 import system
 import tasks
+import ./log_writer { Backlog }
 import ./outcome
 import ./plan { Candidate }
 import ./ranking { Trial }
@@ -26,6 +27,7 @@ type RunningTrial {
   transcript: Transcript = Transcript.new(),
   output: LineReader = LineReader.new(max_line_bytes),
   errors: LineReader = LineReader.new(max_line_bytes),
+  unlogged_lines: Int = 0,
 }
 
 type Runner {
@@ -171,7 +173,7 @@ fn RunningTrial.read_output(edit self, take bytes: List<u8>, is_last: Bool) {
 
     if not has_line { return }
     line = @output.line().utf8_lossy()
-    logging.debug("simulator output", [("recipe", "{@candidate.name}"), ("line", "{line}")])
+    @log_line(:debug, "simulator output", line)
     @transcript.add_line(line)
   }
 }
@@ -188,7 +190,16 @@ fn RunningTrial.read_errors(edit self, take bytes: List<u8>, is_last: Bool) {
 
     if not has_line { return }
     line = @errors.line().utf8_lossy()
-    logging.warn("simulator error output", [("recipe", "{@candidate.name}"), ("line", "{line}")])
+    @log_line(:warn, "simulator error output", line)
+  }
+}
+
+fn RunningTrial.log_line(edit self, level: logging.Level, message: LogLine, line: Str) {
+  if not Log.is_enabled(level) { return }
+  if Backlog.has_room() {
+    logging.log(level, message, [("recipe", "{@candidate.name}"), ("line", "{line}")])
+  } else {
+    @unlogged_lines += 1
   }
 }
 
@@ -197,6 +208,13 @@ fn RunningTrial.finish(take self, ending: exec.RunResult) -> Trial {
   @read_errors([], is_last: true)
 
   name = @candidate.name
+  if @unlogged_lines > 0 {
+    logging.warn("simulator lines left out, since the log wasn't being read", [
+      ("recipe", "{name}"),
+      ("count", "{@unlogged_lines}"),
+    ])
+  }
+
   if ending.status is :timed_out {
     logging.warn("trial killed at deadline", [("recipe", "{name}")])
   }

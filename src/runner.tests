@@ -3,6 +3,7 @@ import system { FakeLog }
 import ./fraction { Fraction }
 
 with Exec, Scripts = FakeExec.new(), Net = FakeStreams.new(), Log = FakeLog.new()
+with Backlog = log_writer.Unsent.for_standard_error()
 
 const good_result = "result cleaned_flux=60 clean_membrane_flux=80\n"
 
@@ -121,6 +122,17 @@ test "the log has each start, deadline kill and outcome" {
     `info: trial scored recipe="r1"`,
     `warn: trial killed at deadline recipe="r0"`,
     `warn: trial unfinished recipe="r0" why="killed at its deadline"`,
+  ]
+}
+
+test "a full log leaves out only a simulator's own lines, and they're still read" {
+  for _ in 0..3 { Backlog.has_room.answer_next(false) }
+  trials = run_scripts([simulator([:stderr("low pH\n"), :stdout("soak 1\n" + good_result)])])
+  expect verdicts(trials) == ["0.75"] and trials[0].last_progress == "soak 1"
+  expect Log.lines == [
+    `info: starting trial recipe="r0" deadline=10s`,
+    `warn: simulator lines left out, since the log wasn't being read recipe="r0" count=3`,
+    `info: trial scored recipe="r0"`,
   ]
 }
 

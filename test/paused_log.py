@@ -16,6 +16,7 @@ case $name in
   late) sleep 6; flux=99 ;;
   healthy) sleep 0.4; seq 30000; flux=50 ;;
   last) flux=40 ;;
+  floods) seq 1000000 >&2; flux=30 ;;
 esac
 echo "result cleaned_flux=$flux clean_membrane_flux=100"
 """
@@ -148,3 +149,15 @@ os.close(writer)
 have_ended = have_ended_within(10, ["healthy"])
 os.close(reader)
 assert run.communicate()[0] == REPORT and run.returncode == 1 and have_ended
+
+# Only 16 MiB of a flood is kept for the reader. The rest is counted, and the outcome still logged.
+reader, writer = os.pipe()
+run = start(["floods"], "60s", subprocess.PIPE, writer)
+os.close(writer)
+assert have_ended_within(60, ["floods"])
+log = read_all(reader)
+assert "floods  0.300000" in run.communicate()[0] and run.returncode == 0
+first, *kept, left_out, outcome = entries_of(log)["floods"]
+assert (first["msg"], outcome["msg"]) == ("starting trial", "trial scored")
+assert len(kept) + int(left_out["count"]) == 1000000
+assert 16 << 20 <= len(log) < 20 << 20, len(log)
