@@ -94,7 +94,11 @@ fn Runner.start(
   simulator: Command,
   deadline: Duration,
 ) {
-  started = @start_process(simulator)
+  started = @start_process(simulator) else {
+    @ended[index] = never_started(candidate)
+    return
+  }
+
   logging.info("starting trial", [("recipe", "{candidate.name}"), ("deadline", "{deadline}")])
   stop = exec.StopOptions { grace: 0s, after_kill: kill_wait }
   is_new = @processes.add(index, started, deadline, stop)
@@ -110,8 +114,8 @@ fn Runner.start(
 
 // The system may run out of open files before the limit is reached. That's no fault of the
 // recipe's, so this tries again each time another trial ends. It doesn't after :busy, when the
-// simulator may have started.
-fn Runner.start_process(edit self, simulator: Command) -> exec.StartResult {
+// simulator may have started. Returns none if the run is interrupted while it waits.
+fn Runner.start_process(edit self, simulator: Command) -> exec.StartResult? {
   options = exec.Start {
     input: :pipe,
     output: :pipe,
@@ -128,7 +132,7 @@ fn Runner.start_process(edit self, simulator: Command) -> exec.StartResult {
     logging.warn("too many files are open, so the next trial waits for one to end")
     were_running = @running.size
     while @running.size == were_running {
-      if tasks.is_canceled() { return :failed(:canceled) }
+      if tasks.is_canceled() { return none }
       @processes.wait()
       @handle_events()
     }
