@@ -21,7 +21,7 @@
 - A clean-membrane flux of zero or less is rejected, even if the cleaned flux is negative too.
 - A good result doesn't count if the simulator then hangs, crashes or prints another result.
 - Processes that a simulator leaves behind get one second to exit. After that they're killed and the trial is unfinished, since they may still have been writing its result.
-- A line of over 1 MiB on a simulator's output makes its result malformed. A number may have 5,000 digits and an exponent of ±5,000. These keep one broken simulator from using up the memory of the whole run.
+- A line of over 1 MiB on a simulator's output makes its result malformed. A number may have 5,000 digits, and an exponent of ±5,000 that's written in at most 5,000 more. These keep one broken simulator from using up the memory of the whole run.
 - If open files run out before the limit is reached, the next trial waits for one to end. Any other failure to start leaves the trial unfinished.
 - A simulator that survives its kill, as on a dead disk, keeps counting toward the limit. If no place is left, the remaining recipes are listed as unfinished.
 - While nothing reads the log, the trials carry on and the log is kept in memory. The report waits until the log has been read, so the two never mix. After Ctrl-C it waits 5 s at most.

@@ -33,12 +33,18 @@ fn Fraction.of(take numerator: Integer, take denominator: Integer) -> Fraction? 
 
 fn power_of_ten(exponent: Size) -> Integer { Integer.from_int(10).pow(exponent) }
 
+// Leading zeros count as digits, since the report pads every row to its longest flux.
+fn read_exponent(text: Str) -> Int? {
+  if text.bytes.count(byte => byte.is_digit()) > big.max_decimal_digits { return none }
+  exponent = try text.to_int()
+  if -max_exponent <= exponent <= max_exponent { exponent } else { none }
+}
+
 // Reads a decimal number, such as 12, -0.5 or 1.5E-06.
 pub fn Fraction.read(text: Str) -> Fraction? {
   lowered = text.lower_ascii()
   (mantissa, exponent_text) = lowered.cut('e')
-  exponent = if exponent_text is some(written) { try written.to_int() } else { 0 }
-  if not (-max_exponent <= exponent <= max_exponent) { return none }
+  exponent = if exponent_text is some(written) { try read_exponent(written) } else { 0 }
 
   is_negative = mantissa.starts_with("-")
   unsigned = mantissa.strip_prefix("-") else mantissa.trim_prefix("+")

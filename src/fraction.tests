@@ -37,6 +37,11 @@ test "a number that's too large to work with is refused" {
   expect Fraction.read("9".repeat(5001)) is none
 }
 
+test "an exponent can't be padded without end" {
+  expect is_same(number("1e-{"0".repeat(4999)}1"), number("0.1"))
+  expect Fraction.read("1e-{"0".repeat(5000)}1") is none
+}
+
 test "nothing is lost to rounding" {
   expect is_same(number("0.1").plus(number("0.2")), number("0.3"))
   expect is_same(number("0.1").divided_by(number("0.3")), number("0.3").divided_by(number("0.9")))
