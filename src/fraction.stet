@@ -69,16 +69,39 @@ pub fn Fraction.compare(self, other: Fraction) -> Int {
 pub fn Fraction.is_negative(self) -> Bool { @numerator.sign() < 0 }
 pub fn Fraction.is_positive(self) -> Bool { @numerator.sign() > 0 }
 
-// The sum is over the least common denominator, so a long total doesn't grow with every term.
+// Of two decimals' denominators, one divides the other. The sum keeps the larger, so a long total
+// doesn't grow with every term.
 pub fn Fraction.plus(self, other: Fraction) -> Fraction {
-  common = @denominator.magnitude.gcd(other.denominator.magnitude).to_integer()
-  own_scale = quotient(other.denominator, common)
-  other_scale = quotient(@denominator, common)
-  numerator = @numerator.mul(own_scale).add(other.numerator.mul(other_scale))
-  Fraction.of(numerator, @denominator.mul(own_scale)) else panic("both scales are above zero")
+  claim result.top() * (@bottom() * other.bottom())
+    == (@top() * other.bottom() + other.top() * @bottom()) * result.bottom()
+
+  (own_scale, other_scale) = scales_to_match(@denominator, other.denominator)
+  Fraction {
+    numerator: @numerator.mul(own_scale).add(other.numerator.mul(other_scale)),
+    denominator: @denominator.mul(own_scale),
+  }
+}
+
+// Returns what to multiply each denominator by, to make the two equal.
+fn scales_to_match(a: Integer, b: Integer) -> (Integer, Integer) {
+  proved require a.value() > 0, b.value() > 0
+  claim result.0.value() > 0
+  claim a.value() * result.0.value() == b.value() * result.1.value()
+
+  if exact_quotient(a, b) is some(scale) { return (Integer.from_int(1), scale) }
+  if exact_quotient(b, a) is some(scale) { return (scale, Integer.from_int(1)) }
+  (copy b, copy a)
+}
+
+fn exact_quotient(dividend: Integer, divisor: Integer) -> Integer? {
+  division = try dividend.div_rem_floor(divisor)
+  if division.remainder.is_zero() { division.quotient } else { none }
 }
 
 pub fn Fraction.times(self, other: Fraction) -> Fraction {
+  claim result.top() == @top() * other.top()
+  claim result.bottom() == @bottom() * other.bottom()
+
   Fraction {
     numerator: @numerator.mul(other.numerator),
     denominator: @denominator.mul(other.denominator),

@@ -62,4 +62,15 @@ test "it agrees with integer arithmetic" (hundredths: i16, tenths: i16) {
   expect is_same(number(a.to_fixed(2)), a)
 }
 
+test "fractions that aren't decimals add up too" {
+  sum = number("1").divided_by(number("6")).plus(number("1").divided_by(number("4")))
+  expect is_same(sum, number("5").divided_by(number("12")))
+}
+
+test "a long total keeps the denominator of its finest term" {
+  var total = number("0")
+  for term in 0..300 { total = total.plus(number("1e-{term % 3}")) }
+  expect "{total.numerator}/{total.denominator}" == "11100/100"
+}
+
 test "any text can be read without a panic" (text: Text) { _ = Fraction.read(text) }
