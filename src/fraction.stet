@@ -20,6 +20,19 @@ pub spec fn Fraction.equals(self, other: Fraction) -> Bool {
   @top() * other.bottom() == other.top() * @bottom()
 }
 
+// A fraction for claims to work with, by the rules of school arithmetic.
+pub spec data Ratio { top: Int, bottom: Int }
+
+pub spec fn Fraction.ratio(self) -> Ratio { Ratio { top: @top(), bottom: @bottom() } }
+
+pub spec fn Ratio.is_value_of(self, fraction: Fraction) -> Bool {
+  fraction.top() * @bottom == @top * fraction.bottom()
+}
+
+pub spec fn Ratio.plus(self, other: Ratio) -> Ratio {
+  Ratio { top: @top * other.bottom + other.top * @bottom, bottom: @bottom * other.bottom }
+}
+
 pub fn Fraction.whole(number: Int) -> Fraction {
   claim result.top() == number and result.bottom() == 1
 
@@ -72,8 +85,8 @@ pub fn Fraction.is_positive(self) -> Bool { @numerator.sign() > 0 }
 // Of two decimals' denominators, one divides the other. The sum keeps the larger, so a long total
 // doesn't grow with every term.
 pub fn Fraction.plus(self, other: Fraction) -> Fraction {
-  claim result.top() * (@bottom() * other.bottom())
-    == (@top() * other.bottom() + other.top() * @bottom()) * result.bottom()
+  claim @ratio().plus(other.ratio()).is_value_of(result)
+  claim if @top() >= 0 and other.top() >= 0 { result.top() >= 0 }
 
   (own_scale, other_scale) = scales_to_match(@denominator, other.denominator)
   Fraction {
@@ -82,10 +95,20 @@ pub fn Fraction.plus(self, other: Fraction) -> Fraction {
   }
 }
 
+// A sum doesn't depend on how its first term is written.
+pub proof fn sums_agree(total: Fraction, term: Fraction, same_total: Ratio, sum: Fraction) {
+  require same_total.is_value_of(total)
+  require total.ratio().plus(term.ratio()).is_value_of(sum)
+  claim same_total.plus(term.ratio()).is_value_of(sum)
+
+  spec expected = same_total.plus(term.ratio())
+  prove total.bottom() * (sum.top() * expected.bottom - expected.top * sum.bottom()) == 0
+}
+
 // Returns what to multiply each denominator by, to make the two equal.
 fn scales_to_match(a: Integer, b: Integer) -> (Integer, Integer) {
   proved require a.value() > 0, b.value() > 0
-  claim result.0.value() > 0
+  claim result.0.value() > 0 and result.1.value() > 0
   claim a.value() * result.0.value() == b.value() * result.1.value()
 
   if exact_quotient(a, b) is some(scale) { return (Integer.from_int(1), scale) }
