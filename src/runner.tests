@@ -98,6 +98,21 @@ test "a trial that goes wrong makes room for the next" {
   ]
 }
 
+test "a second result or a long line spoils a good result, even with no line ending" {
+  ending = each("\n", "")
+  trials = run_scripts([
+    simulator([:stdout(good_result), :sleep(1s), :stdout(good_result.trim() + ending)]),
+    simulator([:stdout(good_result), :stdout("x".repeat(max_line_bytes + 1) + ending)]),
+    simulator([:stdout(good_result), :stdout("x".repeat(max_line_bytes - 1) + ending)]),
+  ])
+
+  expect verdicts(trials) == [
+    "malformed result: it printed more than one result line",
+    "malformed result: it printed a line that's too long to read",
+    "0.75",
+  ]
+}
+
 test "a simulator that outlives its kill still counts toward the limit" {
   Exec.signal.answer_next(:done)  // The fake never gets the kill.
   trials = run_scripts([simulator([:sleep(1h)]), simulator([:stdout(good_result)])], limit: 1)
