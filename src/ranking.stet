@@ -119,12 +119,31 @@ pub fn ranked(trials: [Trial]) -> List<Scored> {
 
   claim result.size == trials.count(trial => trial.outcome is :scored(_))
 
+  claim every name: Text {
+    result.count(row => row.name == name)
+      == trials.count(trial => trial.name == name and trial.outcome is :scored(_))
+  }
+
   best_first(trials.filter_map(trial => trial.scored()))
 }
 
 // Returns the other trials, in the order that they were given.
 pub fn unfinished(trials: [Trial]) -> List<Unfinished> {
   claim result.size == trials.count(trial => trial.outcome is not :scored(_))
+
+  claim every name: Text {
+    result.count(row => row.name == name)
+      == trials.count(trial => trial.name == name and trial.outcome is not :scored(_))
+  }
+
+  // Row for row, they're the trials with no score, each with its own reason.
+  spec unscored = trials.filter(trial => trial.outcome is not :scored(_))
+  claim every index, row in result {
+    row.name == unscored[index].name
+      and unscored[index].outcome is :unfinished(reason)
+      and identical(row.reason, reason)
+      and row.last_progress == unscored[index].last_progress
+  }
 
   trials.filter_map(trial => trial.unfinished())
 }
