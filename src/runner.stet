@@ -31,10 +31,23 @@ type RunningTrial {
 }
 
 type Runner {
+  candidates: [Candidate],
   schedule: Schedule,
   processes: Children<Size> = Children.new(max_queued_bytes: system.no_limit),
   running: Map<Size, RunningTrial> = Map(),
   ended: Map<Size, Trial> = Map(),
+}
+  claim @schedule.total == @candidates.size
+  // Nothing is ever filed under another recipe's number.
+  claim every index, trial in @running {
+    index < @candidates.size and identical(trial.candidate, @candidates[index])
+  }
+  claim every index, trial in @ended {
+    index < @candidates.size and is_trial_of(trial, @candidates[index])
+  }
+
+spec fn is_trial_of(trial: Trial, candidate: Candidate) -> Bool {
+  trial.name == candidate.name and identical(trial.chemical_cost, candidate.chemical_cost)
 }
 
 // Returns a trial for each candidate, in the same order, even if the task is canceled. `deadline`
@@ -45,10 +58,13 @@ pub fn run(
   limit: Limit,
   deadline: Duration,
 ) -> List<Trial> {
-  var runner = Runner { schedule: Schedule.new(limit, candidates.size) }
+  claim result.size == candidates.size
+  claim every index, trial in result { is_trial_of(trial, candidates[index]) }
+
+  var runner = Runner { candidates, schedule: Schedule.new(limit, candidates.size) }
   while not tasks.is_canceled() {
     if runner.schedule.start_next() is some(index) {
-      runner.start(index, candidates[index], simulator, deadline)
+      runner.start(index, simulator, deadline)
 
       // Recipes are written and deadlines are enforced only in a wait. Without this one, the first
       // trials of a large batch would spend their time waiting for the rest to start.
@@ -87,13 +103,10 @@ fn Runner.kill_running(edit self) {
   })
 }
 
-fn Runner.start(
-  edit self,
-  index: Size,
-  candidate: Candidate,
-  simulator: Command,
-  deadline: Duration,
-) {
+fn Runner.start(edit self, index: Size, simulator: Command, deadline: Duration) {
+  proved require index < @candidates.size
+
+  candidate = @candidates[index]
   started = @start_process(simulator) else {
     @ended[index] = never_started(candidate)
     return
