@@ -61,6 +61,30 @@ pub fn run(
   claim result.size == candidates.size
   claim every index, trial in result { is_trial_of(trial, candidates[index]) }
 
+  // Recipes are started in order, each at most once, and only when the schedule has a place.
+  claim before Runner.start(_, index, _, _) {
+    index == Runner.start.calls.size
+      and last Schedule.start_next returned some(next)
+      and next == index
+  }
+
+  claim before Schedule.start_next(schedule) { schedule.limit == limit }
+  claim never uses exec.start except [Runner.start]
+
+  // A place is given back only when its own process is known to be gone.
+  claim before Schedule.release(_, index) {
+    last Children<Size>.next returned some(:exited(key, ending))
+      and key == index
+      and ending.stop_result is not some(:timed_out)
+  }
+
+  // A simulator is sent its own recipe and no other, and gets the deadline that was asked for.
+  claim before Children<Size>.send(_, index, bytes) {
+    index < candidates.size and bytes == candidates[index].input.bytes
+  }
+
+  claim before Children<Size>.add(_, _, _, timeout, _) { timeout == deadline }
+
   var runner = Runner { candidates, schedule: Schedule.new(limit, candidates.size) }
   while not tasks.is_canceled() {
     if runner.schedule.start_next() is some(index) {
@@ -105,6 +129,11 @@ fn Runner.kill_running(edit self) {
 
 fn Runner.start(edit self, index: Size, simulator: Command, deadline: Duration) {
   proved require index < @candidates.size
+  claim before exec.start(_, _) { not (exec.start returned :started(_)) }
+  claim Children.add.calls.size <= 1 and Children.send.calls.size <= 1
+  claim before Children<Size>.add(_, key, _, _, _) { key == index }
+  claim before Children<Size>.send(_, key, _) { key == index }
+  claim after exec.start(_, _) returned :started(_) { Children.add called and Children.send called }
 
   candidate = @candidates[index]
   started = @start_process(simulator) else {
@@ -153,6 +182,14 @@ fn Runner.start_process(edit self, simulator: Command) -> exec.StartResult? {
 }
 
 fn Runner.handle_events(edit self) {
+  // Only the exit of a trial's own process can end it.
+  claim before RunningTrial.finish(trial, ending) {
+    last Children<Size>.next returned some(:exited(index, exit))
+      and identical(ending, exit)
+      and index < (old @candidates).size
+      and identical(trial.candidate, (old @candidates)[index])
+  }
+
   while @processes.next() is some(event) {
     match take event {
       :output(index, bytes) => {
@@ -221,6 +258,9 @@ fn RunningTrial.log_line(edit self, level: logging.Level, message: LogLine, line
 }
 
 fn RunningTrial.finish(take self, ending: exec.RunResult) -> Trial {
+  claim is_trial_of(result, old @candidate)
+  claim if result.outcome is :scored(_) { ending.status is :exited(0) and ending.complete }
+
   @read_output([], is_last: true)
   @read_errors([], is_last: true)
 
