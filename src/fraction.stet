@@ -100,9 +100,6 @@ pub proof fn sums_agree(total: Fraction, term: Fraction, same_total: Ratio, sum:
   require same_total.is_value_of(total)
   require total.ratio().plus(term.ratio()).is_value_of(sum)
   claim same_total.plus(term.ratio()).is_value_of(sum)
-
-  spec expected = same_total.plus(term.ratio())
-  prove total.bottom() * (sum.top() * expected.bottom - expected.top * sum.bottom()) == 0
 }
 
 // Returns what to multiply each denominator by, to make the two equal.

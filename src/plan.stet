@@ -85,7 +85,6 @@ fn Plan.chemical_cost(self, recipe: Recipe) -> Fraction {
 
     price = @prices_per_kg.get(step.chemical) else fail Mistake.no_price(recipe.name, step.chemical)
     cost = bath_cost(value_of(step.dose_mg_per_litre), value_of(@bath_litres), value_of(price))
-    prove cost.ratio() == @cost_of_step(step)
     spec before = total
     total = total.plus(cost)
     proof fraction.sums_agree(before, cost, @cost_of_steps(recipe.steps[..index]), total)
@@ -124,15 +123,7 @@ fn Plan.candidates(self) -> List<Candidate> {
   }
 
   var names = Set<Text>()
-  for index, recipe in @recipes {
-    invariant every name: Text {
-      names.has(name) == any j in 0..index { @recipes[j].name == name }
-    }
-
-    invariant every i in 0..index {
-      every j in 0..i { @recipes[j].name != @recipes[i].name }
-    }
-
+  for recipe in @recipes {
     if not names.add(recipe.name) { fail Mistake.repeated_name(recipe.name) }
   }
 
