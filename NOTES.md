@@ -2,6 +2,7 @@
 
 ## Open questions
 - **Does progress put off the deadline?** The spec kills trials "that stall past their deadline". Here the deadline is a fixed time from the trial's own start, and progress doesn't move it, so a simulator that prints forever still ends. The price is that a slow but healthy trial is killed too.
+- **What should happen when the run itself is suspended?** After Ctrl-Z the simulators carry on, and nothing can kill them until the run resumes. It can't tell when one exited in the meantime, so it scores it, even if that was past the deadline. That's an exception to rule 5. The alternatives are to ignore Ctrl-Z, or to throw away results that may have been on time. A machine too busy to run the tool delays kills in the same way.
 - **What does the real simulator read and print?** The spec gives no format, so README.md defines one. A simulator that speaks another needs a wrapper script.
 - **How is chemical cost worked out?** The spec doesn't say. Here it's dose × bath volume × price, added up over a recipe's steps. Soak time and flush water cost nothing.
 
@@ -21,8 +22,9 @@
 - A clean-membrane flux of zero or less is rejected, even if the cleaned flux is negative too.
 - A good result doesn't count if the simulator then hangs, crashes or prints another result.
 - Processes that a simulator leaves behind get one second to exit. After that they're killed and the trial is unfinished, since they may still have been writing its result.
-- A line of over 1 MiB on a simulator's output makes its result malformed. A number may have 5,000 digits, and an exponent of ±5,000 that's written in at most 5,000 more. These keep one broken simulator from using up the memory of the whole run.
+- A line of over 1 MiB, counting its ending, on a simulator's output makes its result malformed. A number may have 5,000 digits, and an exponent of ±5,000 that's written in at most 5,000 more. These keep one broken simulator from using up the memory of the whole run.
 - If open files run out before the limit is reached, the next trial waits for one to end. Any other failure to start leaves the trial unfinished.
 - A simulator that survives its kill, as on a dead disk, keeps counting toward the limit. If no place is left, the remaining recipes are listed as unfinished.
-- While nothing reads the log, the trials carry on and the log is kept in memory. The report waits until the log has been read, so the two never mix. After Ctrl-C it waits 5 s at most.
-- While 16 MiB of the log is unread, a simulator's own lines are left out of it, and their number is logged when the trial ends. Starts, kills and outcomes are never left out.
+- While nothing reads the log, the trials carry on and the log is kept in memory. The report waits until the log has been read, so the two never mix. After Ctrl-C it waits 5 s at most, and the rest of the log is lost.
+- If the system won't open standard error a second time, the log is written in the ordinary way, and a reader that pauses then pauses the run.
+- While 16 MiB of the log is unread, a simulator's own lines are left out of it, and their number is logged when the trial ends. Starts, kills and outcomes are still kept.

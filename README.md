@@ -28,7 +28,8 @@ shock dose      rejected result: recovery 110.20 / 100.00 is outside 0 to 1  soa
 - `--deadline` counts from each trial's own start, and progress doesn't put it off. The trial is
   then killed, with every process that it started.
 - The report goes to standard output. Standard error gets a JSON line for each start, deadline kill
-  and outcome, and for each line of a simulator's own errors. `--verbose` adds its progress.
+  and outcome, and for each line of a simulator's own errors. `--verbose` adds its progress. The
+  trials carry on while nobody reads that log, but the report waits for it.
 - Ctrl-C kills the running trials, and still writes the report.
 - The exit code is 0 if every trial was scored, 1 if some are unfinished, 2 if nothing was run
   because of a mistake in the command or the plan, and 3 if the report couldn't be written.
@@ -55,13 +56,32 @@ Any line whose first word isn't `result` is progress.
 Proved, for every input:
 - A trial is scored exactly when its process exited by itself with 0, all its output was read, and
   the fluxes that were found in it give a recovery from zero to one, over a clean-membrane flux
-  above zero. Finding the fluxes and reading their digits is only tested.
+  above zero.
+- Fluxes are only taken from a result line, each under its own name. A second result line, or a line
+  that's too long, spoils them, and progress never does. Only tested: splitting the output into
+  lines, noticing that one is too long, reading digits, and that a good result line is accepted.
 - A recovery is exactly the one flux divided by the other, never clipped or rounded.
-- The ranking has each scored trial once and no other, in order of higher recovery, then lower
-  cost, then name. Working out the cost and printing the tables are only tested.
-- The schedule starts each trial at most once, and never counts more as running than the limit.
-  That the real processes follow the schedule is only tested.
+- A recipe's chemical cost is exactly the sum that's given above, and never negative. Once a plan's
+  JSON has been read, it's accepted exactly when its names differ and its chemicals have prices.
+  Reading the JSON and its numbers is only tested.
+- The ranking has each scored trial and no other, in order of higher recovery, then lower cost, then
+  name. The other trials are listed in the plan's order, each with its own reason.
+- Each recipe becomes one trial, with its own name and cost, even in an interrupted run. Each trial
+  has exactly one row in the report's two tables, in those orders. Only tested: the rows' other
+  cells, laying out and printing the tables, and main's passing each stage's answer to the next.
+- At most one simulator is started for a recipe, and only when the schedule has a place, of which
+  there are never more than the limit. A place is given back only when the process library reports
+  that trial's process gone. A simulator is sent only the input that was made for its recipe, and is
+  given the deadline that you set. Writing a recipe as JSON is only tested.
 
-Only tested, on simulated and real processes: that each simulator gets its own recipe, that a
-stalled trial is killed at its deadline and before its entry is written, and that every recipe is
-in the report. Ctrl-C is tested on simulated processes.
+The proofs stop at Stet's process library, and don't say that a run ends or gives every recipe its
+turn. These are only tested, on simulated and real processes:
+- Every recipe gets its turn, and no more processes run at once than the limit.
+- A stalled trial is killed at its deadline, and before its entry is written.
+- Ctrl-C, SIGTERM and SIGHUP kill the running trials, and the report is still written.
+
+That an unread log holds up no trial and changes no outcome is tested on real processes, with a
+pipe, a terminal and a socket.
+
+Checked as it runs: every trial that started has ended before the report is made. If one hadn't, the
+program would stop with an error, and not leave it out.
