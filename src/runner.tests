@@ -1,4 +1,5 @@
 import exec { FakeExec, FakeStreams, Script, ScriptStep, Scripts }
+import sim
 import system { FakeLog }
 import ./fraction { Fraction }
 
@@ -149,6 +150,63 @@ test "a full log leaves out only a simulator's own lines, and they're still read
     `warn: simulator lines left out, since the log wasn't being read recipe="r0" count=3`,
     `info: trial scored recipe="r0"`,
   ]
+}
+
+// A log that holds up the whole program for each line, as the work of writing one does.
+shared type SlowLog { written: List<(Text, MonotonicTime)> = [] }
+
+SlowLog is Log {
+  fn is_enabled(self, _level: system.LogLevel) -> Bool { true }
+
+  fn line(edit self, line: LogLine) {
+    Sim.block_core(10)
+    @written.push((copy line, Clock.monotonic()))
+  }
+
+  fn record(edit self, record: system.LogRecord) { @line(record.text()) }
+}
+
+fn SlowLog.time_of(self, part: Str) -> MonotonicTime {
+  entry = @written.first_where(((line, _)) => line.contains(part)) else panic("it was logged")
+  entry.1
+}
+
+// A simulator that prints many lines at once, and then exits or stalls.
+data Noise { start_second: StartSecond, lines: LineCount, is_error: Bool, stalls: Bool }
+type StartSecond = Int where 0 <= it <= 9
+type LineCount = Int where 0 <= it <= 600
+type Noises = List<Noise> where it.size <= 3
+
+fn Noise.script(self) -> Script {
+  text = List.filled_by(@lines, number => "n{number}\n").join("")
+  simulator([
+    :sleep(@start_second * 1s),
+    if @is_error { :stderr(text) } else { :stdout(text) },
+    :sleep(if @stalls { 1h } else { 0s }),
+  ])
+}
+
+test "whatever the others print, a trial is read and killed on time, and no line is lost" (
+  noises: Noises,
+) with Log = SlowLog {} {
+  began = Clock.monotonic()
+  steady = List.filled_by(18, step => {
+    if step % 2 == 0 { ScriptStep.stdout("soaking\n") } else { ScriptStep.sleep(1s) }
+  })
+
+  scripts = noises.map(noise => noise.script())
+    + [simulator(steady + [:stdout(good_result)]), simulator([:sleep(1h)])]
+  trials = run_scripts(scripts, limit: scripts.size)
+
+  expect verdicts(trials)[noises.size..] == ["0.75", "killed at its deadline"]
+  expect Log.time_of("trial scored") - began < 9500ms
+  expect Log.time_of("killed at deadline recipe=\"r{noises.size + 1}\"") - began < 10500ms
+  for index, noise in noises {
+    own = Log.written.map(((line, _)) => copy line).filter(line => line.contains("\"r{index}\""))
+    printed = own.filter_map(line => line.cut_text(" line=").1.map(text => copy text))
+    expect printed == List.filled_by(noise.lines, number => "\"n{number}\"")
+    expect own.last() is some(line) and line.contains("trial unfinished")
+  }
 }
 
 table Behavior | seconds: Int | verdict: Str {
