@@ -25,6 +25,7 @@
 - A line of over 1 MiB, counting its ending, on a simulator's output makes its result malformed. A number may have 5,000 digits, and an exponent of ±5,000 that's written in at most 5,000 more. These keep one broken simulator from using up the memory of the whole run.
 - If open files run out before the limit is reached, the next trial waits for one to end. Any other failure to start leaves the trial unfinished.
 - A simulator that survives its kill, as on a dead disk, keeps counting toward the limit. If no place is left, the remaining recipes are listed as unfinished.
+- A simulator that prints faster than its lines can be read and logged has to wait, and its deadline keeps running. The other running trials don't wait for it.
 - While nothing reads the log, the trials carry on and the log is kept in memory. The report waits until the log has been read, so the two never mix. After Ctrl-C it waits 5 s at most, and the rest of the log is lost.
 - If the system won't open standard error a second time, the log is written in the ordinary way, and a reader that pauses then pauses the run.
 - While 16 MiB of the log is unread, a simulator's own lines are left out of it, and their number is logged when the trial ends. Starts, kills and outcomes are still kept.

@@ -22,12 +22,21 @@ const helper_grace = 1s
 // as on a dead disk.
 const kill_wait = 5s
 
+// How long one trial's lines are read for, before the other trials and the deadlines get a turn.
+const reading_turn = 200us
+
+// What has come from one of a simulator's streams, and hasn't been read as lines yet.
+type Inbox { bytes: List<u8> = [], lines: LineReader = LineReader.new(max_line_bytes) }
+
+// A trial runs until its process has exited and all its lines have been read.
 type RunningTrial {
   candidate: Candidate,
   transcript: Transcript = Transcript.new(),
-  output: LineReader = LineReader.new(max_line_bytes),
-  errors: LineReader = LineReader.new(max_line_bytes),
+  output: Inbox = Inbox {},
+  errors: Inbox = Inbox {},
+  has_unread: Bool = false,
   unlogged_lines: Int = 0,
+  ending: exec.RunResult? = none,
 }
 
 type Runner {
@@ -87,19 +96,17 @@ pub fn run(
 
   var runner = Runner { candidates, schedule: Schedule.new(limit, candidates.size) }
   while not tasks.is_canceled() {
-    if runner.schedule.start_next() is some(index) {
+    if not runner.has_unread_leftovers() and runner.schedule.start_next() is some(index) {
       runner.start(index, simulator, deadline)
 
-      // Recipes are written and deadlines are enforced only in a wait. Without this one, the first
+      // Recipes are written and deadlines are enforced only in a turn. Without this one, the first
       // trials of a large batch would spend their time waiting for the rest to start.
-      tasks.limit_waits(0s, () => runner.processes.wait())
-    } else if runner.processes.is_empty() {
+      runner.take_turn(may_wait: false)
+    } else if runner.running.is_empty() {
       break
     } else {
-      runner.processes.wait()
+      runner.take_turn(may_wait: true)
     }
-
-    runner.handle_events()
   }
 
   runner.kill_running()
@@ -117,13 +124,15 @@ fn never_started(candidate: Candidate) -> Trial {
   }
 }
 
+// No trial starts while this is so, or the output of those that have exited could pile up.
+fn Runner.has_unread_leftovers(self) -> Bool {
+  @running.any((_, trial) => trial.ending is not none)
+}
+
 fn Runner.kill_running(edit self) {
   tasks.uncanceled(forever, () => {
     for index in @running.keys() { @processes.stop(index) }
-    while not @processes.is_empty() {
-      @processes.wait()
-      @handle_events()
-    }
+    while not @running.is_empty() { @take_turn(may_wait: true) }
   })
 }
 
@@ -175,15 +184,27 @@ fn Runner.start_process(edit self, simulator: Command) -> exec.StartResult? {
     were_running = @running.size
     while @running.size == were_running {
       if tasks.is_canceled() { return none }
-      @processes.wait()
-      @handle_events()
+      @take_turn(may_wait: true)
     }
   }
 }
 
+// Serves every simulator once. It takes little time, however much they print.
+fn Runner.take_turn(edit self, may_wait: Bool) {
+  if may_wait and not @running.any((_, trial) => trial.has_unread) {
+    @processes.wait()
+  } else {
+    _ = tasks.yield_now()  // The log and Ctrl-C need their turns too.
+    tasks.limit_waits(0s, () => @processes.wait())
+  }
+
+  @handle_events()
+  for index in @running.keys() { @read_lines(index) }
+}
+
 fn Runner.handle_events(edit self) {
   // Only the exit of a trial's own process can end it.
-  claim before RunningTrial.finish(trial, ending) {
+  claim before RunningTrial.note_exit(trial, ending) {
     last Children<Size>.next returned some(:exited(index, exit))
       and identical(ending, exit)
       and index < (old @candidates).size
@@ -194,15 +215,17 @@ fn Runner.handle_events(edit self) {
     match take event {
       :output(index, bytes) => {
         edit trial = @running.get(index) else panic("only a running trial has events")
-        trial.read_output(bytes, is_last: false)
+        trial.output.bytes.append(bytes)
+        trial.has_unread = true
       }
       :error(index, bytes) => {
         edit trial = @running.get(index) else panic("only a running trial has events")
-        trial.read_errors(bytes, is_last: false)
+        trial.errors.bytes.append(bytes)
+        trial.has_unread = true
       }
       :writable(_) => {}
       :exited(index, ending) => {
-        trial = @running.swap_remove(index) else panic("only a running trial has events")
+        edit trial = @running.get(index) else panic("only a running trial has events")
         if ending.stop_result is some(:timed_out) {
           // Starting another in its place could break the limit.
           logging.error("simulator outlived its kill, and keeps its place", [
@@ -212,40 +235,73 @@ fn Runner.handle_events(edit self) {
           @schedule.release(index)
         }
 
-        @ended[index] = trial.finish(ending)
+        trial.note_exit(ending)
       }
     }
   }
 }
 
-fn RunningTrial.read_output(edit self, take bytes: List<u8>, is_last: Bool) {
-  loop {
-    has_line = @output.next_from_buffer(edit bytes, is_last) catch _ {
-      @transcript.add_long_line()
-      continue
-    }
+// Reads some of a trial's lines, and ends the trial if they were its last.
+fn Runner.read_lines(edit self, index: Size) {
+  // It's judged by the exit that was noted for it.
+  claim before RunningTrial.finish(_, ending) {
+    (old @running).get(index) is some(trial) and identical(trial.ending, some(ending))
+  }
 
-    if not has_line { return }
-    line = @output.line().utf8_lossy()
-    @log_line(:debug, "simulator output", line)
-    @transcript.add_line(line)
+  edit trial = @running.get(index) else panic("only a running trial is read")
+  if not trial.has_unread { return }
+  turn_ends = Clock.monotonic() + reading_turn
+  while trial.has_unread and Clock.monotonic() < turn_ends { trial.read_line() }
+
+  // A simulator that prints faster than it's read has to wait, and nobody else does.
+  @processes.pause(index, :output, on: trial.has_unread)
+  @processes.pause(index, :error, on: trial.has_unread)
+
+  if not trial.has_unread and trial.ending is some(ending) {
+    @ended[index] = trial.finish(ending)
+    _ = @running.swap_remove(index)
   }
 }
 
-fn RunningTrial.read_errors(edit self, take bytes: List<u8>, is_last: Bool) {
-  loop {
-    has_line = @errors.next_from_buffer(edit bytes, is_last) catch too_long {
-      logging.warn("simulator error output skipped", [
-        ("recipe", "{@candidate.name}"),
-        ("why", "{too_long}"),
-      ])
-      continue
-    }
+fn Inbox.next_line(edit self, is_last: Bool) -> Bool {
+  @lines.next_from_buffer(edit @bytes, is_last)
+}
 
-    if not has_line { return }
-    line = @errors.line().utf8_lossy()
-    @log_line(:warn, "simulator error output", line)
+fn RunningTrial.note_exit(edit self, take ending: exec.RunResult) {
+  @ending = ending
+  @has_unread = true  // Its last line may have no line ending.
+}
+
+fn RunningTrial.read_line(edit self) { @has_unread = @read_output_line() or @read_error_line() }
+
+// Returns false if there's no whole line to read.
+fn RunningTrial.read_output_line(edit self) -> Bool {
+  has_line = @output.next_line(is_last: @ending is not none) catch _ {
+    @transcript.add_long_line()
+    return true
   }
+
+  if not has_line { return false }
+  line = @output.lines.line().utf8_lossy()
+  @log_line(:debug, "simulator output", line)
+  @transcript.add_line(line)
+  true
+}
+
+// Returns false if there's no whole line to read.
+fn RunningTrial.read_error_line(edit self) -> Bool {
+  has_line = @errors.next_line(is_last: @ending is not none) catch too_long {
+    logging.warn("simulator error output skipped", [
+      ("recipe", "{@candidate.name}"),
+      ("why", "{too_long}"),
+    ])
+    return true
+  }
+
+  if not has_line { return false }
+  line = @errors.lines.line().utf8_lossy()
+  @log_line(:warn, "simulator error output", line)
+  true
 }
 
 fn RunningTrial.log_line(edit self, level: logging.Level, message: LogLine, line: Str) {
@@ -257,12 +313,11 @@ fn RunningTrial.log_line(edit self, level: logging.Level, message: LogLine, line
   }
 }
 
-fn RunningTrial.finish(take self, ending: exec.RunResult) -> Trial {
-  claim is_trial_of(result, old @candidate)
+fn RunningTrial.finish(self, ending: exec.RunResult) -> Trial {
+  // A second result may be among the lines that haven't been read.
+  proved require not @has_unread
+  claim is_trial_of(result, @candidate)
   claim if result.outcome is :scored(_) { ending.status is :exited(0) and ending.complete }
-
-  @read_output([], is_last: true)
-  @read_errors([], is_last: true)
 
   name = @candidate.name
   if @unlogged_lines > 0 {

@@ -189,6 +189,8 @@ fn Noise.script(self) -> Script {
 test "whatever the others print, a trial is read and killed on time, and no line is lost" (
   noises: Noises,
 ) with Log = SlowLog {} {
+  // A fake that took time to answer would never answer a poll that has none.
+  sim.set_max_delay(0ms)
   began = Clock.monotonic()
   steady = List.filled_by(18, step => {
     if step % 2 == 0 { ScriptStep.stdout("soaking\n") } else { ScriptStep.sleep(1s) }
