@@ -211,6 +211,30 @@ test "whatever the others print, a trial is read and killed on time, and no line
   }
 }
 
+type Seconds = Int where 0 <= it <= 20
+type RunTimes = List<Seconds> where 1 <= it.size <= 3
+
+test "whenever the run is held up, a late trial isn't scored and one seen in time is" (
+  run_times: RunTimes,
+  held_from: Seconds,
+  held_for: Seconds,
+) {
+  scripts = run_times.map(seconds => simulator([:stdout(good_result), :sleep(seconds * 1s)]))
+  trials = tasks.cancel_when(
+    () => run_scripts(scripts, limit: 3, deadline: 10500ms),
+    () => {
+      if tasks.sleep(held_from * 1s + 250ms) is :woke { sim.block_core(held_for * 1s) }
+      _ = tasks.sleep(forever)
+    },
+  )
+
+  for index, seconds in run_times {
+    seen_at = if seconds > held_from { max(seconds, held_from + held_for) } else { seconds }
+    if seconds > 10 { expect trials[index].outcome is :unfinished(_) }
+    if seen_at <= 10 { expect trials[index].outcome is :scored(_) }
+  }
+}
+
 table Behavior | seconds: Int | verdict: Str {
   quick        | 1            | "0.75"
   slow         | 7            | "0.75"
