@@ -2,7 +2,7 @@
 
 ## Open questions
 - **Does progress put off the deadline?** The spec kills trials "that stall past their deadline". Here the deadline is a fixed time from the trial's own start, and progress doesn't move it, so a simulator that prints forever still ends. The price is that a slow but healthy trial is killed too.
-- **What should happen when the run itself is suspended?** After Ctrl-Z the simulators carry on, and nothing can kill them until the run resumes. It can't tell when one exited in the meantime, so it scores it, even if that was past the deadline. That's an exception to rule 5. The alternatives are to ignore Ctrl-Z, or to throw away results that may have been on time. A machine too busy to run the tool delays kills in the same way.
+- **Should Ctrl-Z be ignored?** While the run is suspended the simulators carry on, and nothing can kill them until it resumes. That's an exception to rule 5's kill at the deadline, and a machine too busy to run the tool delays kills in the same way. The run can't tell when a simulator exited in the meantime, so if the deadline has passed, it doesn't score it. That may throw away a result that was on time. Ignoring Ctrl-Z would avoid both, but you couldn't use it to send a run to the background.
 - **What does the real simulator read and print?** The spec gives no format, so README.md defines one. A simulator that speaks another needs a wrapper script.
 - **How is chemical cost worked out?** The spec doesn't say. Here it's dose × bath volume × price, added up over a recipe's steps. Soak time and flush water cost nothing.
 
@@ -11,7 +11,7 @@
 2. A trial that was killed, crashed or reported a malformed result never gets a score or a rank.
 3. A score is the cleaned flux divided by the clean-membrane flux. One outside zero to one is rejected, never clipped.
 4. A higher recovery always ranks first. Equal recoveries go by lower chemical cost, then by recipe name.
-5. A stalled trial is killed at its deadline, before it's written down as unfinished, and doesn't hold up the others.
+5. A stalled trial is killed at its deadline, before it's written down as unfinished, and doesn't hold up the others. A trial that overran is never scored.
 6. Each of my recipes gets one trial, is sent to that trial alone, and is in the report exactly once.
 
 ## Other rules that a user would notice

@@ -26,7 +26,8 @@ shock dose      rejected result: recovery 110.20 / 100.00 is outside 0 to 1  soa
 
 - `--jobs` is the most trials that may run at once.
 - `--deadline` counts from each trial's own start, and progress doesn't put it off. The trial is
-  then killed, with every process that it started.
+  then killed, with every process that it started. Don't leave the run suspended by Ctrl-Z: the
+  deadlines keep running, and a trial that isn't seen to end in time isn't scored.
 - The report goes to standard output. Standard error gets a JSON line for each start, deadline kill
   and outcome, and for each line of a simulator's own errors. `--verbose` adds its progress. The
   trials carry on while nobody reads that log, but the report waits for it.
@@ -54,9 +55,9 @@ Any line whose first word isn't `result` is progress.
 ## What's proved, and what's only tested
 
 Proved, for every input:
-- A trial is scored exactly when its process exited by itself with 0, all its output was read, and
-  the fluxes that were found in it give a recovery from zero to one, over a clean-membrane flux
-  above zero.
+- A trial is scored exactly when its process was seen to exit with 0 by its deadline, all its output
+  came, and the fluxes that were found in it give a recovery from zero to one, over a clean-membrane
+  flux above zero. Timing the exit is only tested.
 - Fluxes are only taken from a result line, each under its own name. A second result line, or a line
   that's too long, spoils them, and progress never does. Only tested: splitting the output into
   lines, noticing that one is too long, reading digits, and that a good result line is accepted.

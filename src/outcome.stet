@@ -11,10 +11,15 @@ pub type Score { pub readonly fluxes: Fluxes, pub readonly recovery: Fraction }
   claim @recovery.top() == @fluxes.cleaned.value.top() * @fluxes.clean_membrane.value.bottom()
   claim @recovery.bottom() == @fluxes.cleaned.value.bottom() * @fluxes.clean_membrane.value.top()
 
+// How a trial's process ended, and how long after its start that was seen. If the run was held up
+// meanwhile, as by Ctrl-Z, nothing says how much sooner it really ended.
+pub data Ending { run: exec.RunResult, seen_after: Duration }
+
 pub type Outcome = scored(Score) | unfinished(Reason)
 
 pub type Reason =
   | past_deadline
+  | seen_late
   | interrupted
   | never_started
   | not_runnable
@@ -48,18 +53,20 @@ pub fn score(fluxes: Fluxes) -> Outcome {
 }
 
 // How the process ended comes first, since a simulator may print a result and then hang or crash.
-pub fn judge(run: exec.RunResult, reported: Reported) -> Outcome {
+pub fn judge(ending: Ending, deadline: Duration, reported: Reported) -> Outcome {
   claim (result is :scored(_))
-    == (run.status is :exited(0)
-      and run.complete
+    == (ending.run.status is :exited(0)
+      and ending.run.complete
+      and ending.seen_after <= deadline
       and reported is :fluxes(fluxes)
       and is_in_range(fluxes))
   claim if result is :scored(given) {
     reported is :fluxes(fluxes) and identical(given.fluxes, fluxes)
   }
 
-  match run.status {
-    :exited(0) if not run.complete => :unfinished(:left_processes)
+  match ending.run.status {
+    :exited(0) if not ending.run.complete => :unfinished(:left_processes)
+    :exited(0) if ending.seen_after > deadline => :unfinished(:seen_late)
     :exited(0) => match reported {
       :fluxes(fluxes) => score(fluxes)
       :flawed(flaw) => :unfinished(:malformed(flaw))
@@ -78,6 +85,7 @@ pub fn judge(run: exec.RunResult, reported: Reported) -> Outcome {
 pub fn Reason.explain(self) -> Text {
   match self {
     :past_deadline => "killed at its deadline"
+    :seen_late => "wasn't seen to end by its deadline"
     :interrupted => "killed when the run was interrupted"
     :never_started => "the run ended before its turn"
     :not_runnable => "couldn't start: the simulator isn't a program"

@@ -6,7 +6,7 @@ import streams { LineReader }
 import system
 import tasks
 import ./log_writer { Backlog }
-import ./outcome
+import ./outcome { Ending }
 import ./plan { Candidate }
 import ./ranking { Trial }
 import ./schedule { Limit, Schedule }
@@ -31,16 +31,18 @@ type Inbox { bytes: List<u8> = [], lines: LineReader = LineReader.new(max_line_b
 // A trial runs until its process has exited and all its lines have been read.
 type RunningTrial {
   candidate: Candidate,
+  began: MonotonicTime,
   transcript: Transcript = Transcript.new(),
   output: Inbox = Inbox {},
   errors: Inbox = Inbox {},
   has_unread: Bool = false,
   unlogged_lines: Int = 0,
-  ending: exec.RunResult? = none,
+  ending: Ending? = none,
 }
 
 type Runner {
   candidates: [Candidate],
+  deadline: Duration,
   schedule: Schedule,
   processes: Children<Size> = Children.new(max_queued_bytes: system.no_limit),
   running: Map<Size, RunningTrial> = Map(),
@@ -71,7 +73,7 @@ pub fn run(
   claim every index, trial in result { is_trial_of(trial, candidates[index]) }
 
   // Recipes are started in order, each at most once, and only when the schedule has a place.
-  claim before Runner.start(_, index, _, _) {
+  claim before Runner.start(_, index, _) {
     index == Runner.start.calls.size
       and last Schedule.start_next returned some(next)
       and next == index
@@ -93,11 +95,12 @@ pub fn run(
   }
 
   claim before Children<Size>.add(_, _, _, timeout, _) { timeout == deadline }
+  claim before outcome.judge(_, allowed, _) { allowed == deadline }
 
-  var runner = Runner { candidates, schedule: Schedule.new(limit, candidates.size) }
+  var runner = Runner { candidates, deadline, schedule: Schedule.new(limit, candidates.size) }
   while not tasks.is_canceled() {
     if not runner.has_unread_leftovers() and runner.schedule.start_next() is some(index) {
-      runner.start(index, simulator, deadline)
+      runner.start(index, simulator)
 
       // Recipes are written and deadlines are enforced only in a turn. Without this one, the first
       // trials of a large batch would spend their time waiting for the rest to start.
@@ -136,7 +139,7 @@ fn Runner.kill_running(edit self) {
   })
 }
 
-fn Runner.start(edit self, index: Size, simulator: Command, deadline: Duration) {
+fn Runner.start(edit self, index: Size, simulator: Command) {
   proved require index < @candidates.size
   claim before exec.start(_, _) { not (exec.start returned :started(_)) }
   claim Children.add.calls.size <= 1 and Children.send.calls.size <= 1
@@ -150,11 +153,11 @@ fn Runner.start(edit self, index: Size, simulator: Command, deadline: Duration) 
     return
   }
 
-  logging.info("starting trial", [("recipe", "{candidate.name}"), ("deadline", "{deadline}")])
+  logging.info("starting trial", [("recipe", "{candidate.name}"), ("deadline", "{@deadline}")])
   stop = exec.StopOptions { grace: 0s, after_kill: kill_wait }
-  is_new = @processes.add(index, started, deadline, stop)
+  @running[index] = RunningTrial { candidate, began: Clock.monotonic() }
+  is_new = @processes.add(index, started, @deadline, stop)
   if not is_new { panic("each trial starts once") }
-  @running[index] = RunningTrial { candidate }
 
   match @processes.send(index, candidate.input) {
     :queued => @processes.close(index)
@@ -244,7 +247,7 @@ fn Runner.handle_events(edit self) {
 // Reads some of a trial's lines, and ends the trial if they were its last.
 fn Runner.read_lines(edit self, index: Size) {
   // It's judged by the exit that was noted for it.
-  claim before RunningTrial.finish(_, ending) {
+  claim before RunningTrial.finish(_, ending, _) {
     (old @running).get(index) is some(trial) and identical(trial.ending, some(ending))
   }
 
@@ -258,7 +261,7 @@ fn Runner.read_lines(edit self, index: Size) {
   @processes.pause(index, :error, on: trial.has_unread)
 
   if not trial.has_unread and trial.ending is some(ending) {
-    @ended[index] = trial.finish(ending)
+    @ended[index] = trial.finish(ending, @deadline)
     _ = @running.swap_remove(index)
   }
 }
@@ -267,8 +270,10 @@ fn Inbox.next_line(edit self, is_last: Bool) -> Bool {
   @lines.next_from_buffer(edit @bytes, is_last)
 }
 
-fn RunningTrial.note_exit(edit self, take ending: exec.RunResult) {
-  @ending = ending
+fn RunningTrial.note_exit(edit self, take run: exec.RunResult) {
+  claim @ending is some(ending) and identical(ending.run, old run)
+
+  @ending = Ending { run, seen_after: Clock.monotonic() - @began }
   @has_unread = true  // Its last line may have no line ending.
 }
 
@@ -313,11 +318,14 @@ fn RunningTrial.log_line(edit self, level: logging.Level, message: LogLine, line
   }
 }
 
-fn RunningTrial.finish(self, ending: exec.RunResult) -> Trial {
+fn RunningTrial.finish(self, ending: Ending, deadline: Duration) -> Trial {
   // A second result may be among the lines that haven't been read.
   proved require not @has_unread
   claim is_trial_of(result, @candidate)
-  claim if result.outcome is :scored(_) { ending.status is :exited(0) and ending.complete }
+  claim identical(result.outcome, outcome.judge(ending, deadline, @transcript.reported))
+  claim if result.outcome is :scored(_) {
+    ending.run.status is :exited(0) and ending.run.complete and ending.seen_after <= deadline
+  }
 
   name = @candidate.name
   if @unlogged_lines > 0 {
@@ -327,11 +335,11 @@ fn RunningTrial.finish(self, ending: exec.RunResult) -> Trial {
     ])
   }
 
-  if ending.status is :timed_out {
+  if ending.run.status is :timed_out {
     logging.warn("trial killed at deadline", [("recipe", "{name}")])
   }
 
-  verdict = outcome.judge(ending, @transcript.reported)
+  verdict = outcome.judge(ending, deadline, @transcript.reported)
   match verdict {
     :scored(_) => logging.info("trial scored", [("recipe", "{name}")])
     :unfinished(reason) =>
