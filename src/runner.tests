@@ -114,6 +114,17 @@ test "a second result or a long line spoils a good result, even with no line end
   ]
 }
 
+test "a finished trial doesn't hold on to a huge progress line" {
+  dump = "state {"0.123456,".repeat(100_000)} saved\n"
+  [trial] = run_scripts([simulator([:stdout(dump + good_result)], code: each(0, 1))]) else {
+    panic("there's one recipe")
+  }
+
+  kept = trial.last_progress else panic("it printed progress")
+  expect kept.size < 1000
+  expect kept.starts_with("state 0.123456,") and kept.ends_with("0.123456, saved")
+}
+
 test "a simulator that outlives its kill still counts toward the limit" {
   Exec.signal.answer_next(:done)  // The fake never gets the kill.
   trials = run_scripts([simulator([:sleep(1h)]), simulator([:stdout(good_result)])], limit: 1)
