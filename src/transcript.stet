@@ -2,6 +2,9 @@
 // any other line is progress.
 import ./fraction { Fraction }
 
+// Every trial's last progress is kept until the report, where it has to fit in a row.
+const max_progress_bytes = 300
+
 // `text` is the figure as the simulator printed it.
 pub data Flux { text: Text, value: Fraction }
 pub data Fluxes { cleaned: Flux, clean_membrane: Flux }
@@ -26,6 +29,7 @@ pub type Transcript {
   // In whatever order they come, a second result or a line that's too long spoils a good result.
   claim if @reported is :fluxes(_) { @result_lines.size == 1 and not @has_long_line }
   claim (@reported is :flawed(:no_result)) == (@result_lines.size == 0 and not @has_long_line)
+  claim if @last_progress is some(kept) { kept.size <= max_progress_bytes }
 
 pub spec fn is_result_line(line: Str) -> Bool {
   words = line.words().remaining()
