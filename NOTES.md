@@ -23,6 +23,7 @@
 - A good result doesn't count if the simulator then hangs, crashes or prints another result.
 - Processes that a simulator leaves behind get one second to exit. After that they're killed and the trial is unfinished, since they may still have been writing its result.
 - A line of over 1 MiB, counting its ending, on a simulator's output makes its result malformed. A number may have 5,000 digits, and an exponent of ±5,000 that's written in at most 5,000 more. These keep one broken simulator from using up the memory of the whole run.
+- In the report, a last progress line of over 300 bytes loses its middle. In the log, a simulator's line is cut after 1,000 bytes.
 - If open files run out before the limit is reached, the next trial waits for one to end. Any other failure to start leaves the trial unfinished.
 - A simulator that survives its kill, as on a dead disk, keeps counting toward the limit. If no place is left, the remaining recipes are listed as unfinished.
 - A simulator that prints faster than its lines can be read and logged has to wait, and its deadline keeps running. The other running trials don't wait for it.

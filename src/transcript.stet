@@ -74,7 +74,7 @@ pub fn Transcript.add_line(edit self, line: Str) {
   words = line.words().list()
   first_word = words.first() else return
   if first_word != "result" {
-    @last_progress = line.trim()
+    @last_progress = shortened(line.trim())
   } else {
     @reported = match @reported {
       :flawed(:no_result) => read_result(words[1..])
@@ -84,6 +84,14 @@ pub fn Transcript.add_line(edit self, line: Str) {
 
     @result_lines = proof_only(@result_lines + [line])
   }
+}
+
+// It keeps both ends, since a progress bar that's redrawn on one line has its latest state last.
+fn shortened(line: Str) -> Text {
+  if line.size <= max_progress_bytes { return line }
+  gap = " ... "
+  half = (max_progress_bytes - gap.size) / 2
+  line.first_bytes(half) + gap + line.last_bytes(half)
 }
 
 // A line that wasn't read may have been a result, so no other result can be trusted.

@@ -22,6 +22,12 @@ test "the last progress line is kept" {
   expect transcript_of(["fouling", " soak 40% ", "", good_result]).last_progress == "soak 40%"
 }
 
+test "only a progress line that's over the limit loses its middle" {
+  expect transcript_of(["é".repeat(150)]).last_progress == "é".repeat(150)
+  expect transcript_of(["é".repeat(150) + "!"]).last_progress
+    == "{"é".repeat(73)} ... {"é".repeat(73)}!"
+}
+
 expect flaw_in([]) == :no_result
 
 expect flaw_in(["results are coming", "no result cleaned_flux=1 clean_membrane_flux=2"])
