@@ -99,7 +99,7 @@ pub fn run(
 
   var runner = Runner { candidates, deadline, schedule: Schedule.new(limit, candidates.size) }
   while not tasks.is_canceled() {
-    if not runner.has_unread_leftovers() and runner.schedule.start_next() is some(index) {
+    if not runner.is_far_behind() and runner.schedule.start_next() is some(index) {
       runner.start(index, simulator)
 
       // Recipes are written and deadlines are enforced only in a turn. Without this one, the first
@@ -128,8 +128,8 @@ fn never_started(candidate: Candidate) -> Trial {
 }
 
 // No trial starts while this is so, or the output of those that have exited could pile up.
-fn Runner.has_unread_leftovers(self) -> Bool {
-  @running.any((_, trial) => trial.ending is not none)
+fn Runner.is_far_behind(self) -> Bool {
+  @running.count((_, trial) => trial.ending is not none) >= @schedule.limit
 }
 
 fn Runner.kill_running(edit self) {

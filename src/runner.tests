@@ -222,6 +222,16 @@ test "whatever the others print, a trial is read and killed on time, and no line
   }
 }
 
+test "an exited simulator's unread lines keep the next waiting only if they'd pile up"
+    with Log = SlowLog {} {
+  sim.set_max_delay(0ms)
+  limit = each(1, 3)
+  noise = Noise { start_second: 0, lines: 100, is_error: false, stalls: false }
+  _ = run_scripts([noise.script(), simulator([]), simulator([])], limit)
+  has_waited = Log.time_of(`starting trial recipe="r2"`) > Log.time_of(`unfinished recipe="r0"`)
+  expect has_waited == (limit == 1)
+}
+
 type Seconds = Int where 0 <= it <= 20
 type RunTimes = List<Seconds> where 1 <= it.size <= 3
 
