@@ -44,9 +44,10 @@ milligrams converted to kilograms, and a recipe's chemical cost is the sum over 
 
 ## The simulator
 
-It's started with no arguments, so wrap it in a script if it needs some. Its input is one line of
-JSON, with the recipe's `name` and `steps` and the plan's `bath_litres`. It has to print exactly
-one line like this, with both fluxes in the same unit, and exit with 0:
+It's started with no arguments, so wrap it in a script if it needs some. Start it there with `exec`,
+or the script may hide a crash. Its input is one line of JSON, with the recipe's `name` and `steps`
+and the plan's `bath_litres`. It has to print exactly one line like this, with both fluxes in the
+same unit, and exit with 0:
 
     result cleaned_flux=82.5 clean_membrane_flux=1.0e2
 
@@ -60,7 +61,9 @@ Proved, for every input:
   flux above zero. Timing the exit is only tested.
 - Fluxes are only taken from a result line, each under its own name. A second result line, or a line
   that's too long, spoils them, and progress never does. Only tested: splitting the output into
-  lines, noticing that one is too long, reading digits, and that a good result line is accepted.
+  lines, reading every one of them, noticing that one is too long, reading digits, and that a good
+  result line is accepted.
+- At most 300 bytes of a trial's progress are kept for the report.
 - A recovery is exactly the one flux divided by the other, never clipped or rounded.
 - A recipe's chemical cost is exactly the sum that's given above, and never negative. Once a plan's
   JSON has been read, it's accepted exactly when its names differ and its chemicals have prices.
@@ -79,6 +82,8 @@ The proofs stop at Stet's process library, and don't say that a run ends or give
 turn. These are only tested, on simulated and real processes:
 - Every recipe gets its turn, and no more processes run at once than the limit.
 - A stalled trial is killed at its deadline, and before its entry is written.
+- Simulators that print without end don't keep the others from being read or killed on time.
+- A trial that overran while the run was suspended isn't scored.
 - Ctrl-C, SIGTERM and SIGHUP kill the running trials, and the report is still written.
 
 That an unread log holds up no trial and changes no outcome is tested on real processes, with a
